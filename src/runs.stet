@@ -74,13 +74,10 @@ fn evidence_for(window: [Run], bit_length: F64) -> F64 {
   evidence
 }
 
-// Returns the bit lengths that fit better than chance, and better than their neighbors.
-fn candidates(window: [Run]) -> List<Estimate> {
-  if window.is_empty() { return [] }
-  durations = window.map(run => run.duration).sorted_by(duration => duration)
-  (short_run, median_run) = (durations[window.size / 4], durations[window.size / 2])
-  var tried = List<Estimate>(), bit_length = max(short_run / 6.0, shortest_bit)
-  while bit_length < median_run * 2.0 {
+// Returns the bit lengths in a range that fit better than chance, and better than their neighbors.
+fn candidates_between(window: [Run], shortest: F64, longest: F64) -> List<Estimate> {
+  var tried = List<Estimate>(), bit_length = max(shortest, shortest_bit)
+  while bit_length < longest {
     tried.push(Estimate { bit_length, evidence: evidence_for(window, bit_length) })
     bit_length *= search_step
   }
@@ -92,6 +89,11 @@ fn candidates(window: [Run]) -> List<Estimate> {
   }
 
   peaks
+}
+
+fn candidates(window: [Run]) -> List<Estimate> {
+  durations = window.map(run => run.duration).sorted_by(duration => duration)
+  candidates_between(window, durations[window.size / 4] / 6.0, durations[window.size / 2] * 2.0)
 }
 
 // A steady tone fits several bit lengths, so a near tie goes to the one nearest the usual.
@@ -109,7 +111,8 @@ fn vote(fit: Estimate) -> F64 {
 
 // Returns the bit length in one window of runs, given the recording's usual one.
 pub fn local_bit_length(window: [Run], usual: F64) -> F64? {
-  best_near(candidates(window), usual)?.bit_length
+  nearby = candidates_between(window, usual / search_reach, usual * search_reach)
+  best_near(nearby, usual)?.bit_length
 }
 
 // Returns the recording's usual bit length: the one that explains most of it, when each window may
