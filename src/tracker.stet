@@ -15,7 +15,7 @@ const glitch_evidence = -1.5
 const doubtful_ticks = 4
 
 // The clock can drift by much of a bit in a longer run, so it's started again after one.
-pub const pause_bits = 16.5
+const pause_bits = 16.5
 
 // A signal that's at neither level for this long has dropped out, and isn't sending a long run.
 const dropout_bits = 8
@@ -31,6 +31,8 @@ pub data Lock {
   reaches_start: Bool,  // whether the clock also holds from the start of the recording
   reaches_end: Bool,
 }
+
+pub fn Lock.last_bit_length(self) -> F64 { @ticks[@ticks.size - 1].belief.bit_length }
 
 pub data Tracker {
   samples: [F64],

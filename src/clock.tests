@@ -1,0 +1,90 @@
+import random
+import ./signals { Line, Signal, random_bits }
+
+// Every bit has to start where the bit with that number was really sent.
+fn expect_true_positions(timeline: Timeline, signal: Signal, tolerance: F64) {
+  for bit in timeline.bits {
+    expect bit.start.is_near(signal.starts[bit.number], tolerance * bit.length())
+  }
+}
+
+fn expect_whole(signal: Signal, tolerance: F64) {
+  timeline = recover(signal.samples).timeline
+  expect timeline.gaps == []
+  expect timeline.bits.size >= signal.starts.size - 3
+  expect_true_positions(timeline, signal, tolerance)
+}
+
+fn rms(errors: [TimingError]) -> F64 {
+  (errors.sum(error => error.bits * error.bits) / F64(errors.size)).sqrt()
+}
+
+test "no bit slips on a wandering, noisy tape" (seed: u16, length: u8) {
+  bit_length = 5.0 + F64(length) / 10.0
+  line = Line { bit_length, wow: 0.02, drift: 0.05, jitter: 0.04, noise: 0.08, seed }
+  expect_whole(line.send(random_bits(800, seed)), 0.25)
+}
+
+test "a large, slow change of speed is followed" {
+  expect_whole(Line { drift: each(-0.3, 0.5) }.send(random_bits(5000)), 0.05)
+}
+
+test "very few samples a bit are enough" {
+  expect_whole(Line { bit_length: each(2.3, 3.0, 3.7), slope: 0.9 }.send(random_bits(1000)), 0.2)
+}
+
+test "jitter is measured, and wow isn't counted in it" {
+  bits = random_bits(5000)
+  expect rms(recover(Line { wow: 0.03 }.send(bits).samples).errors) < 0.005
+  expect rms(recover(Line { wow: 0.03, jitter: 0.05 }.send(bits).samples).errors)
+    .is_near(0.05, 0.004)
+}
+
+test "a late transition has a positive error" {
+  errors = recover(Line { late_rise: 0.2 }.send(random_bits(500)).samples).errors
+  expect errors.all(error => error.bits.is_near(if error.is_rising { 0.1 } else { -0.1 }, 0.03))
+}
+
+test "a long run is counted exactly" (seed: u8, level: Bool) {
+  run = List.filled(each(15, 17, 60, 1000), level)
+  bits = random_bits(300, seed) + run + random_bits(300, seed)
+  expect_whole(Line { bit_length: 7.7, jitter: 0.03, drift: 0.02, seed }.send(bits), 0.25)
+}
+
+test "an idle line before and after the data has a clock" {
+  idle = List.filled(3000, true)
+  expect_whole(Line { noise: 0.01 }.send(idle + random_bits(200) + idle), 0.25)
+}
+
+test "a dropout is reported, and none of it is overlaid" (seed: u16, is_noisy: Bool) {
+  var signal = Line { jitter: 0.02, seed }.send(random_bits(700, seed)), rng = random.new(seed)
+  signal.spoil(300.0, 360.0, _ => rng.normal() * if is_noisy { 0.8 } else { 0.03 })
+  timeline = recover(signal.samples).timeline
+  [gap] = timeline.gaps else panic("expected one gap")
+  expect signal.starts[270] <= gap.start <= signal.starts[300]
+  expect signal.starts[360] <= gap.end <= signal.starts[390]
+  expect_true_positions(timeline, signal, 0.1)
+}
+
+test "the clock is found again after a splice" {
+  first = Line { bit_length: 12.0 }.send(random_bits(300)).samples[..3594]
+  second = Line { bit_length: each(12.0, 14.5) }.send(random_bits(300, 2)).samples
+  [gap] = recover(first + second).timeline.gaps else panic("expected one gap")
+  expect gap.start < 3594.0 < gap.end and gap.bit_count < 50
+}
+
+test "a given bit length and threshold are used" {
+  tone = Line {}.send(List.filled_by(400, i => i % 4 < 2))
+  recovered = recover(tone.samples, Settings { bit_length: 12.0, threshold: 0.1 })
+  expect_true_positions(recovered.timeline, tone, 0.05)
+  expect recovered.levels.threshold == 0.1
+}
+
+test "a flat line or noise has no clock" {
+  expect recover([]) fails NotFound.no_transitions
+  expect recover([2.0, 2.0]) fails NotFound.no_transitions
+  var rng = random.new(1)
+  hiss = List.filled_by(50_000, _ => rng.normal())
+  width = each(1, 4, 30)
+  expect recover(List.filled_by(49_000, i => hiss[i..i + width].sum())) fails NotFound.no_clock
+}
