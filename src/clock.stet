@@ -3,11 +3,15 @@ import ./grid
 import ./kalman { Filter }
 import ./runs { Estimate }
 import ./timeline { Timeline }
-import ./tracker { Lock, Tracker }
+import ./tracker { Framing, Lock, Tracker }
 import ./transitions { Levels, Transition }
 
-// Whatever is none is worked out from the recording.
-pub data Settings { threshold: F64? = none, bit_length: F64? = none, follow_bits: F64 = 100.0 }
+pub data Settings {
+  threshold: F64? = none,   // worked out from the recording if it's none
+  bit_length: F64? = none,  // likewise
+  follow_bits: F64 = 100.0,
+  frame_bits: Int? = none,  // the bits in a character, on an asynchronous serial line
+}
 
 // How far a transition is from the nearest boundary, in bits. It's positive if it's late.
 pub data TimingError { bits: F64, is_rising: Bool }
@@ -18,6 +22,12 @@ pub type NotFound = no_transitions | no_clock
 
 type Reading { levels: Levels, transitions: List<Transition>, estimate: Estimate }
 
+// A serial line idles high at logic levels and low on an RS-232 cable, so both are tried.
+fn Settings.framings(self) -> List<Framing?> {
+  bits = @frame_bits else return [none]
+  [Framing { bits, idles_high: true }, Framing { bits, idles_high: false }]
+}
+
 // Takes the guess at the levels whose transitions look most like a signal. The earlier guesses are
 // the more robust, so a later one has to be clearly better.
 fn best_reading(samples: [F64], settings: Settings) -> Reading {
@@ -27,7 +37,10 @@ fn best_reading(samples: [F64], settings: Settings) -> Reading {
     levels = Levels { ..guess, threshold: settings.threshold else guess.threshold }
     found = transitions.find(samples, levels)
     if not found.is_empty() { failure = :no_clock }
-    estimate = runs.estimate(runs.between(found)) else continue
+    estimate = settings.framings()
+        .filter_map(framing => runs.estimate(tracker.timed_runs(found, framing)))
+        .max_by(fit => fit.evidence)
+      else continue
     if estimate.evidence > 1.25 * (best?.estimate.evidence else 0.0) {
       best = Reading { levels, transitions: found, estimate }
     }
@@ -67,22 +80,29 @@ fn add_lock(edit timeline: Timeline, lock: Lock, length_before: F64?, boundaries
   for end in boundaries[1..] { timeline.add_bit(end) }
 }
 
+fn find_locks(samples: [F64], reading: Reading, settings: Settings) -> List<Lock> {
+  attempts = settings.framings().map(
+    framing => Tracker {
+      samples,
+      levels: reading.levels,
+      transitions: reading.transitions,
+      usual_bit_length: settings.bit_length else reading.estimate.bit_length,
+      filter: Filter(settings.follow_bits),
+      framing,
+    }.locks()
+  )
+
+  attempts.max_by(locks => locks.sum(lock => lock.evidence)) else panic("there's always a framing")
+}
+
 pub fn recover(samples: [F64], settings: Settings = Settings {}) -> Recovered {
   reading = best_reading(samples, settings)
-  tracker = Tracker {
-    samples,
-    levels: reading.levels,
-    transitions: reading.transitions,
-    usual_bit_length: settings.bit_length else reading.estimate.bit_length,
-    filter: Filter(settings.follow_bits),
-  }
-
   end = F64(samples.size - 1)
-  locks = tracker.locks()
+  locks = find_locks(samples, reading, settings)
   last_lock = locks.last() else fail NotFound.no_clock
   var timeline = Timeline(0.0, 0), errors = List<TimingError>()
   for i, lock in locks {
-    boundaries = grid.boundaries(lock, tracker.filter, end)
+    boundaries = grid.boundaries(lock, Filter(settings.follow_bits), end)
     add_lock(edit timeline, lock, locks.get(i - 1)?.last_bit_length(), boundaries)
     errors += timing_errors(reading.transitions, lock, boundaries)
   }

@@ -88,3 +88,22 @@ test "a flat line or noise has no clock" {
   width = each(1, 4, 30)
   expect recover(List.filled_by(49_000, i => hiss[i..i + width].sum())) fails NotFound.no_clock
 }
+
+test "each character on a serial line has its own clock" (seed: u8, idles_high: Bool) {
+  (least_stop, spread) = each((1.0, 0.0), (1.5, 0.0), (1.0, 3.0), (1.0, 200.0))
+  var rng = random.new(seed)
+  var held: List<(Bool, F64)> = [(idles_high, 30.0)]
+  for _ in 0..40 {
+    held.push((not idles_high, 1.0))
+    for _ in 0..8 { held.push((rng.chance(0.5), 1.0)) }
+    held.push((idles_high, least_stop + spread * rng.float()))
+  }
+
+  signal = Line { jitter: 0.01, noise: 0.02, seed }.send_held(held)
+  recovered = recover(signal.samples, Settings { frame_bits: 10 })
+  expect recovered.timeline.gaps == []
+  expect rms(recovered.errors) < 0.02
+  for start in signal.starts[1..400] {
+    expect recovered.timeline.bits.any(bit => bit.start.is_near(start, 1.0))
+  }
+}

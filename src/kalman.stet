@@ -58,6 +58,9 @@ pub fn Filter.restart(self, now: Belief, time: F64) -> Belief {
   }
 }
 
+// Keeps later transitions from moving this tick. The smoother can't divide by a variance of 0.
+pub fn Belief.pinned(self) -> Belief { Belief { ..self, time_variance: jitter_variance / 1000.0 } }
+
 // Corrects `now` with hindsight, given the corrected belief `bits` later (Rauch-Tung-Striebel).
 // That takes out the filter's lag behind a change of speed.
 pub fn Filter.smooth(self, now: Belief, bits: F64, later: Belief) -> Belief {

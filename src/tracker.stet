@@ -21,15 +21,19 @@ const pause_bits = 16.5
 const dropout_bits = 8
 
 // How a tick follows from the one before it.
-pub type Step = counted(bits: Int) | pause
+pub type Step = counted(bits: Int) | pause | start_bit
+
+// On an asynchronous serial line, each character has its own clock, which its start bit sets.
+pub data Framing { bits: Int, idles_high: Bool }
 
 // A transition that steered the clock, by its index, and what was believed just after it.
-pub data Tick { transition: Int, step: Step, belief: Belief }
+pub data Tick { transition: Int, step: Step, belief: Belief, character_start: F64? = none }
 
 pub data Lock {
   ticks: List<Tick>,
   reaches_start: Bool,  // whether the clock also holds from the start of the recording
   reaches_end: Bool,
+  evidence: F64,
 }
 
 pub fn Lock.last_bit_length(self) -> F64 { @ticks[@ticks.size - 1].belief.bit_length }
@@ -40,6 +44,7 @@ pub data Tracker {
   transitions: [Transition],
   usual_bit_length: F64,
   filter: Filter,
+  framing: Framing? = none,
 }
 
 // The next attempt starts at the transition `next`.
@@ -67,13 +72,27 @@ fn Tracker.drops_out_before(self, index: Int) -> Bool {
   quiet_bits == dropout_bits
 }
 
+// A serial line may idle for any time, so only its runs at the other level are whole bits.
+pub fn timed_runs(found: [Transition], framing: Framing?) -> List<runs.Run> {
+  runs.between(found).filter(run => some(run.is_high) != framing?.idles_high)
+}
+
+// As in a receiver, a start bit is the first move away from idle after the middle of a stop bit.
+fn Tracker.is_start_bit(self, index: Int, last_start: F64?, bit_length: F64) -> Bool {
+  framing = @framing else return false
+  if @transitions[index].is_rising == framing.idles_high { return false }
+  start = last_start else return true
+  @transitions[index].time - start > (F64(framing.bits) - 0.5) * bit_length
+}
+
 fn Tracker.first_tick(self, index: Int) -> Tick? {
   if @is_glitch(index, @usual_bit_length) { return none }
   end = min(index + runs.window_runs + 1, @transitions.size)
-  window = runs.between(@transitions[..end].last_items(runs.window_runs + 1))
+  window = timed_runs(@transitions[..end].last_items(runs.window_runs + 1), @framing)
   bit_length = try runs.local_bit_length(window, @usual_bit_length)
   belief = Belief { time: @transitions[index].time, bit_length }
-  Tick { transition: index, step: :pause, belief }
+  character_start = if @is_start_bit(index, none, bit_length) { some(belief.time) } else { none }
+  Tick { transition: index, step: :pause, belief, character_start }
 }
 
 // Glitches don't interrupt a pause.
@@ -87,6 +106,11 @@ fn Tracker.ends_pause(self, index: Int, last: Tick) -> Bool {
 fn Tracker.weigh(self, index: Int, last: Tick) -> (F64, Tick?) {
   time = @transitions[index].time
   if @is_glitch(index, last.belief.bit_length) { return (glitch_evidence, none) }
+  if @is_start_bit(index, last.character_start, last.belief.bit_length) {
+    belief = @filter.restart(last.belief, time).pinned()
+    return (0.0, Tick { transition: index, step: :start_bit, belief, character_start: time })
+  }
+
   if @ends_pause(index, last) {
     belief = @filter.restart(last.belief, time)
     return (0.0, Tick { transition: index, step: :pause, belief })
@@ -97,7 +121,10 @@ fn Tracker.weigh(self, index: Int, last: Tick) -> (F64, Tick?) {
   expected = @filter.predict(last.belief, F64(bits))
   evidence = expected.evidence(time)
   if evidence < stray_evidence { return (evidence, none) }
-  (evidence, Tick { transition: index, step: :counted(bits), belief: expected.observe(time) })
+  (
+    evidence,
+    Tick { ..last, transition: index, step: :counted(bits), belief: expected.observe(time) },
+  )
 }
 
 fn Tracker.is_plausible(self, belief: Belief) -> Bool {
@@ -134,7 +161,7 @@ fn Tracker.confirm(self, attempt: Attempt) -> Lock? {
   reaches_end = attempt.next == @transitions.size and not @drops_out_before(attempt.next)
   from = if reaches_start { 0 } else { doubtful_ticks }
   to = attempt.ticks.size - if reaches_end { 0 } else { doubtful_ticks }
-  Lock { ticks: attempt.ticks[from..to], reaches_start, reaches_end }
+  Lock { ticks: attempt.ticks[from..to], reaches_start, reaches_end, evidence: attempt.evidence }
 }
 
 pub fn Tracker.locks(self) -> List<Lock> {
