@@ -1,6 +1,7 @@
 // Makes signals for the tests, whose true bits and timing are known.
 import math { pi, tau }
 import random
+import ./timeline { Bit }
 
 // Times are in bits, except for `bit_length`, which is in samples. The levels are -1 V and 1 V.
 pub data Line {
@@ -67,4 +68,9 @@ pub fn Signal.spoil(edit self, from: F64, to: F64, change: fn(F64) -> F64) {
 pub fn Signal.time_of(self, position: F64) -> F64 {
   bit = position.floor().to_int_clamped(0, @starts.size - 2)
   @starts[bit] + (position - F64(bit)) * (@starts[bit + 1] - @starts[bit])
+}
+
+// The bits as they were really sent.
+pub fn Signal.bits(self) -> List<Bit> {
+  List.filled_by(@starts.size - 1, i => Bit { number: i, start: @starts[i], end: @starts[i + 1] })
 }
