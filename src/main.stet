@@ -1,25 +1,75 @@
 // The command: it reads the options and the recording, and writes what the other modules make.
 import cli
 import io
-import ./recording { Rate, Recording }
+import ./analysis
+import ./clock
+import ./keep_out
+import ./recording { Rate, Recording, Voltage }
+import ./report
+import ./runs
 import ./text_format
 import ./wav
 
 type Channel = Int where it >= 1, "must be 1 or more"
+type FrameBits = Int where it >= 3, "must count a start bit, the data and a stop bit"
+
+// A clock that's any quicker would follow single transitions, and hide their errors.
+type FollowBits = Int where it >= 30, "must be 30 or more"
 
 // Recovers the clock of a recorded digital signal, and draws its eye diagram.
 data Options {
   recording: cli.FileOrDash,  // a WAV file, or text with lines of VOLTS or SECONDS,VOLTS
+  keep_out: keep_out.Shape?,  // box:BITS,VOLTS or diamond:BITS,VOLTS or corners '0.2,0 0.5,1 0.8,0'
   channel: Channel = 1,       // which channel to read
   rate: Rate?,                // samples per second, in place of what the recording says
+  bit_rate: Rate?,            // roughly the bits per second, in place of an estimate
+  threshold: Voltage?,        // the voltage between low and high, in place of their midpoint
+  frame: FrameBits?,          // for a serial line, the bits in a character: 10 for 8N1
+  follow: FollowBits = 100,   // follow wobbles in speed that take more than this many bits
 }
 
-Options is cli.Cli { recording as "RECORDING", rate as "--rate HZ" }
+Options is cli.Cli {
+  recording as "RECORDING",
+  keep_out as "-k --keep-out SHAPE",
+  rate as "--rate HZ",
+  bit_rate as "--bit-rate HZ",
+  threshold as "--threshold VOLTS",
+  frame as "--frame BITS",
+  follow as "--follow BITS"
+}
+
+table BadBitRate | message: LogLine {
+  no_rate        | "--bit-rate needs --rate, since the recording has no times"
+  too_fast       | "--bit-rate leaves fewer than 2 samples a bit"
+  too_slow       | "--bit-rate makes a bit longer than the recording"
+}
+
+table explanation(failure: clock.NotFound) -> LogLine {
+  :no_transitions => "the signal never crosses its threshold"
+  :no_clock       => "found no clock, which takes about 20 regular transitions. For a serial line, try --frame"
+}
 
 fn read_recording(options: Options) -> Recording {
   contents = io.reader_or_stdin(options.recording.path()).read_all()
   if wav.is_wav(contents) { return wav.parse(contents, options.channel, options.rate) }
   text_format.parse(contents, options.channel, options.rate)
+}
+
+fn given_bit_length(bit_rate: Rate?, recording: Recording) -> F64? {
+  given = try bit_rate
+  bit_length = (recording.rate else fail BadBitRate.no_rate) / given
+  if bit_length < runs.shortest_bit { fail BadBitRate.too_fast }
+  if bit_length > F64(recording.samples.size) { fail BadBitRate.too_slow }
+  bit_length
+}
+
+fn clock_settings(options: Options, recording: Recording) -> clock.Settings {
+  clock.Settings {
+    threshold: options.threshold,
+    bit_length: given_bit_length(options.bit_rate, recording),
+    follow_bits: F64(options.follow),
+    frame_bits: options.frame,
+  }
 }
 
 fn main() -> u8 {
@@ -28,6 +78,11 @@ fn main() -> u8 {
     return io.report(2, "eye: can't read the recording: {e}")
   }
 
-  Console.print("{recording.samples.size} samples")
+  settings = clock_settings(options, recording) catch e { return io.report(2, "eye: {e.message}") }
+  findings = analysis.analyze(recording, settings, options.keep_out) catch e {
+    return io.report(1, "eye: {explanation(e)}")
+  }
+
+  for line in report.lines(findings) { Console.print(line) }
   0
 }

@@ -1,5 +1,11 @@
 #!/bin/sh
-# Tries the built program, $PROGRAM, in an empty folder.
+# Tries the built program, $PROGRAM, on a long version of the example: 4 million samples.
 set -e
 
-printf '0\n1\n' | "$PROGRAM" - | grep -q '2 samples'
+awk -v bits=200000 -f "$(dirname "$0")/../examples/worn-tape.awk" > tape.csv
+"$PROGRAM" - --keep-out diamond:0.5,1 < tape.csv > report
+cat report
+
+grep -q '^Clock  *1,200 bit/s' report
+grep -q '^Clock lost  *1 stretch$' report
+test "$(awk '$1 == "bit" { printf "%s ", $2 }' report)" = '500 2222 3100 '
