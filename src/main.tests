@@ -1,5 +1,5 @@
 // These tests run the real main on a simulated machine.
-import server/scenarios { CommandResult, run_command }
+import server/scenarios { CommandResult, read_file, run_command, write_file }
 import ./signals { Line, random_bits }
 
 // Ten samples a bit. Bit 101 is weak, and bits 300 to 349 are silent.
@@ -72,5 +72,28 @@ test "an option that can't be right is refused" with scenarios {
     ] {
       expect run_command("tape {option}").exit_code == 2
     }
+  })
+}
+
+test "the chart shows the measurements" with scenarios {
+  with_tool(() => {
+    write_file("a<b", tape())
+    expect run_command("a<b -k diamond:0.5,1").exit_code == 0
+    svg = read_file("eye.svg") else panic("no chart was saved")
+    for words in ["Eye diagram of a&lt;b", "1.400 V", "0.910 bit", "bit 101 (sample 1008)"] {
+      expect svg.contains(">{words}</text>")
+    }
+
+    // The plot's center is at (484, 350). A bit is 400 pixels, and 2.32 V is 480.
+    expect svg.contains("d='M384 350L484 246.6L584 350L484 453.4z'")
+    expect svg.contains("cy='412.1' r='6'")
+  })
+}
+
+test "the chart never replaces the recording" with scenarios {
+  with_tool(() => {
+    expect run_command("tape -o ./tape") == refusal(2, "the chart would overwrite the recording")
+    expect read_file("tape") == tape()
+    expect run_command("tape -o missing/eye.svg").exit_code == 3
   })
 }

@@ -1,5 +1,6 @@
 // Puts an analysis into words.
 import ./analysis { Analysis }
+import ./opening { Opening }
 import ./timeline { Bit, Gap }
 import ./trace
 
@@ -41,12 +42,16 @@ pub fn pace(analysis: Analysis) -> Text {
   "{number(bit_rate, bit_rate / 1000.0).with_commas()} bit/s, {length}"
 }
 
+pub fn best_reading(analysis: Analysis, opening: Opening) -> Text {
+  "{volts(analysis, opening.best_volts)} at {number(opening.best_phase(), 0.01)} bit"
+}
+
 fn opening_lines(analysis: Analysis) -> List<Text> {
   opening = analysis.opening else return ["Opening       none: the eye is closed"]
   height = volts(analysis, opening.clear.size())
   [
     "Opening       {height} high, {bits(opening.phases().size())} wide",
-    "Best reading  {volts(analysis, opening.best_volts)} at {number(opening.best_phase(), 0.01)} bit",
+    "Best reading  {best_reading(analysis, opening)}",
   ]
 }
 
