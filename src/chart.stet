@@ -4,6 +4,7 @@ import ./analysis { Analysis }
 import ./eye_plot
 import ./plot { box, label, path }
 import ./report
+import ./timing_plots
 
 const style: Html = embed "style.html"
 const width = 1200.0
@@ -95,6 +96,8 @@ pub fn svg(analysis: Analysis, name: Str) -> Text {
     label(84.0, 66.0, "note", report.pace(analysis)),
     eye_plot.draw(analysis, 84.0, 110.0),
     findings(analysis, 920.0, 100.0),
+    timing_plots.draw_errors(analysis.histogram, 84.0, 672.0, 357.0),
+    timing_plots.draw_speed(analysis, 540.0, 672.0, 620.0),
   ]
 
   page: Html = """

@@ -16,4 +16,8 @@
   .shape { fill: #ff6b7a; fill-opacity: 0.14; fill-rule: evenodd; stroke: #ff6b7a; stroke-dasharray: 5 3 }
   .intruder { fill: #ff6b7a }
   .lost { fill: #b79cff }
+  path.lost { fill-opacity: 0.55 }
+  .rising { fill: #4fd1b5 }
+  .falling { fill: #4a8be0 }
+  .speed { fill: none; stroke: #4fd1b5; stroke-width: 1.6; stroke-linejoin: round; stroke-linecap: round }
 </style>
