@@ -33,7 +33,7 @@ fn Settings.framings(self) -> List<Framing?> {
 fn best_reading(samples: [F64], settings: Settings) -> Reading {
   var best: Reading? = none
   var failure = NotFound.no_transitions
-  for guess in transitions.guess_levels(samples) {
+  for guess in transitions.guess_levels(samples).flat_map(found => found.with_each_hysteresis()) {
     levels = Levels { ..guess, threshold: settings.threshold else guess.threshold }
     found = transitions.find(samples, levels)
     if not found.is_empty() { failure = :no_clock }

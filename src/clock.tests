@@ -107,3 +107,18 @@ test "each character on a serial line has its own clock" (seed: u8, idles_high: 
     expect recovered.timeline.bits.any(bit => bit.start.is_near(start, 1.0))
   }
 }
+
+test "heavy noise on finely sampled slopes doesn't lose the clock" {
+  expect_whole(Line { bit_length: 400.0, noise: 0.2 }.send(random_bits(200)), 0.05)
+}
+
+test "a line so slow that single bits barely cross the threshold has a clock" {
+  var signal = Line {}.send(random_bits(1000)), charge = 0.0
+  signal.spoil(0.0, 1001.0, volts => {
+    charge += (volts - charge) / 13.0
+    charge
+  })
+
+  timeline = recover(signal.samples).timeline
+  expect timeline.gaps == [] and timeline.bits.all(bit => bit.length().is_near(12.3, 0.3))
+}

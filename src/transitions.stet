@@ -1,13 +1,19 @@
 // Finds a signal's two levels, and the moments when it passes from one to the other.
 import sorted
 
-pub data Levels { low: F64, high: F64, threshold: F64 }
+pub data Levels { low: F64, high: F64, threshold: F64, hysteresis_share: F64 = 0.15 }
 pub data Transition { time: F64, is_rising: Bool }
 
 pub fn Levels.swing(self) -> F64 { @high - @low }
 
 // How far past the threshold the signal has to go, so that noise on a slope isn't a transition.
-pub fn Levels.hysteresis(self) -> F64 { 0.15 * @swing() }
+pub fn Levels.hysteresis(self) -> F64 { @hysteresis_share * @swing() }
+
+// Heavy noise needs more hysteresis than usual, and a line so slow that single bits barely cross
+// the threshold needs less.
+pub fn Levels.with_each_hysteresis(self) -> List<Levels> {
+  [self, Levels { ..self, hysteresis_share: 0.3 }, Levels { ..self, hysteresis_share: 0.04 }]
+}
 
 fn median(values: [F64]) -> F64? { (try sorted.quantiles(values, [0.5]))[0] }
 
