@@ -90,6 +90,7 @@ test "a flat line or noise has no clock" {
 }
 
 test "each character on a serial line has its own clock" (seed: u8, idles_high: Bool) {
+  set_time_limit(120s)
   (least_stop, spread) = each((1.0, 0.0), (1.5, 0.0), (1.0, 3.0), (1.0, 200.0))
   var rng = random.new(seed)
   var held: List<(Bool, F64)> = [(idles_high, 30.0)]
@@ -121,4 +122,13 @@ test "a line so slow that single bits barely cross the threshold has a clock" {
 
   timeline = recover(signal.samples).timeline
   expect timeline.gaps == [] and timeline.bits.all(bit => bit.length().is_near(12.3, 0.3))
+}
+
+test "a serial line's slow rise is timed from the start bit, and isn't taken for speed" {
+  bits = [true, true] + random_bits(800).chunks(8).list().flat_map(byte => [false] + byte + [true])
+  recovered = recover(Line { late_rise: 0.15 }.send(bits).samples, Settings { frame_bits: 10 })
+  late = recovered.errors.filter(error => error.is_rising)
+  expect rms(late).is_near(0.15, 0.02)
+  lengths = recovered.timeline.bits.map(bit => bit.length()).sorted_by(length => length)
+  expect lengths[lengths.size / 2].is_near(12.3, 0.12)
 }

@@ -35,10 +35,11 @@ pub fn Filter.predict(self, now: Belief, bits: F64) -> Belief {
   }
 }
 
-pub fn Belief.observe(self, transition_time: F64) -> Belief {
+pub fn Belief.observe(self, transition_time: F64, weight: F64 = 1.0) -> Belief {
+  variance = @time_variance + jitter_variance / weight
   surprise = transition_time - @time
-  time_gain = @time_variance / (@time_variance + jitter_variance)
-  length_gain = @covariance / (@time_variance + jitter_variance)
+  time_gain = @time_variance / variance
+  length_gain = @covariance / variance
   Belief {
     time: @time + time_gain * surprise,
     bit_length: @bit_length + length_gain * surprise,

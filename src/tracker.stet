@@ -10,6 +10,7 @@ const evidence_to_lose = 15.0  // About 6 transitions that are far from any tick
 const evidence_forgiven = 4.0  // At an end of the recording, there's no room to make up for a slip.
 const stray_evidence = -2.5    // A transition that fits worse than this doesn't steer the clock.
 const glitch_evidence = -1.5
+const missed_stop_evidence = -2.0  // This is what tells a serial line's idle level from the other.
 
 // The ticks next to a lost stretch may be noise that fits by chance, so this many are given up.
 const doubtful_ticks = 4
@@ -77,12 +78,16 @@ pub fn timed_runs(found: [Transition], framing: Framing?) -> List<runs.Run> {
   runs.between(found).filter(run => some(run.is_high) != framing?.idles_high)
 }
 
-// As in a receiver, a start bit is the first move away from idle after the middle of a stop bit.
+// As in a receiver, a character is over in the middle of its stop bit.
+fn Tracker.is_past_character(self, index: Int, start: F64?, bit_length: F64) -> Bool {
+  @framing is some(framing)
+    and start is some(time)
+    and @transitions[index].time - time > (F64(framing.bits) - 0.5) * bit_length
+}
+
 fn Tracker.is_start_bit(self, index: Int, last_start: F64?, bit_length: F64) -> Bool {
-  framing = @framing else return false
-  if @transitions[index].is_rising == framing.idles_high { return false }
-  start = last_start else return true
-  @transitions[index].time - start > (F64(framing.bits) - 0.5) * bit_length
+  leaves_idle = @framing?.idles_high == some(not @transitions[index].is_rising)
+  leaves_idle and (last_start is none or @is_past_character(index, last_start, bit_length))
 }
 
 fn Tracker.first_tick(self, index: Int) -> Tick? {
@@ -121,10 +126,13 @@ fn Tracker.weigh(self, index: Int, last: Tick) -> (F64, Tick?) {
   expected = @filter.predict(last.belief, F64(bits))
   evidence = expected.evidence(time)
   if evidence < stray_evidence { return (evidence, none) }
-  (
-    evidence,
-    Tick { ..last, transition: index, step: :counted(bits), belief: expected.observe(time) },
-  )
+
+  // A character ends by returning to idle, so if that slope is slow, it looks like a slow clock.
+  weight = if @framing?.idles_high == some(@transitions[index].is_rising) { 0.05 } else { 1.0 }
+  belief = expected.observe(time, weight)
+  tick = Tick { ..last, transition: index, step: :counted(bits), belief }
+  missed_stop = @is_past_character(index, last.character_start, last.belief.bit_length)
+  (if missed_stop { evidence + missed_stop_evidence } else { evidence }, tick)
 }
 
 fn Tracker.is_plausible(self, belief: Belief) -> Bool {
