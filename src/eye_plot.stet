@@ -18,9 +18,11 @@ fn color_of(shade: Int) -> colors.Color {
   colors.oklab(0.46 + 0.51 * level, 0.12 * hue.cos(), 0.12 * hue.sin())
 }
 
+// A plain logarithm would give most of the eye the same few pale shades.
 fn shade_of(count: Int, most: Int) -> Int? {
   if count == 0 { return none }
-  (F64(shades) * F64(count).ln() / F64(most + 1).ln()).to_int_clamped(0, shades - 1)
+  level = (F64(count).ln() / F64(most + 1).ln()).powi(2)
+  (F64(shades) * level).to_int_clamped(0, shades - 1)
 }
 
 // Shows all of the signal, except for a spike that would squash the eye.
