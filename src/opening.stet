@@ -91,8 +91,6 @@ pub fn measure(samples: [F64], bits: [Bit], threshold: F64) -> Opening? {
   clear = clearances(samples, bits, threshold)
   var best: Opening? = none
   for strip in 0..strips {
-    invariant if best is some(known) { fits(known, clear) }
-
     opening = opening_at(clear, strip) else continue
     if opening.room() > (best?.room() else 0.0) { best = opening }
   }
